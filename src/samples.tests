@@ -1,8 +1,9 @@
-// Short ways to write catalogs and repairs in tests.
+// Short ways to write catalogs, repairs and stock in tests.
 import ./catalog { Catalog, Page, Replacement }
 import ./chassis { Chassis, Range, Vehicle }
 import ./job { Repair, Wanted }
 import ./parts { PartNumber, Pieces, Quantity }
+import ./stock { Item, Shillings, Stock, Units }
 
 pub fn serial(serial: Int) -> Chassis { Chassis { series: "J", serial } }
 pub fn serials(first: Int, last: Int) -> Range { Range { series: "J", first, last } }
@@ -64,4 +65,18 @@ pub fn plain_vehicle() -> Vehicle { Vehicle { chassis: serial(100) } }
 
 pub fn with_axle_from(donor: Int) -> Vehicle {
   Vehicle { chassis: serial(100), swapped: Map.of_pairs([("axle", serial(donor))]) }
+}
+
+// The item's SKU is its contents, as in "A" or "A B*2".
+pub fn item_of(contents: Str, in_stock: Units, price: Shillings = 100) -> Item {
+  Item { sku: contents, name: "Item {contents}", price, in_stock, contents: pieces(contents) }
+}
+
+pub fn stock_of(items: [Item]) -> Stock {
+  var stock = Stock.new()
+  for item in items {
+    stock.add(item) catch _ { panic("the same SKU has the same contents") }
+  }
+
+  stock
 }
