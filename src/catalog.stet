@@ -69,7 +69,15 @@ pub fn Replacement.step_from(self, part: PartNumber, chassis: Chassis) -> Step? 
   none
 }
 
+pub spec fn Catalog.lists(self, step: Step) -> Bool {
+  @pages.get(step.from) is some(page) and page.replacements.has(step.replacement)
+}
+
 pub fn Catalog.steps_from(self, part: PartNumber, chassis: Chassis) -> List<Step> {
+  claim every step in result {
+    step.from == part and @lists(step) and is_allowed(step, chassis)
+  }
+
   page = @pages.get(part) else return []
   page.replacements.filter_map(replacement => replacement.step_from(part, chassis))
 }
@@ -77,8 +85,19 @@ pub fn Catalog.steps_from(self, part: PartNumber, chassis: Chassis) -> List<Step
 // A part that's called for, and the assembly that it goes in.
 pub data Need { part: PartNumber, assembly: Assembly? }
 
+// A part goes in the assembly that its page names, and if there's none, in `otherwise`.
+pub spec fn Catalog.placed(self, part: PartNumber, otherwise: Assembly?) -> Need {
+  if @pages.get(part) is some(page) and page.assembly is some(own) {
+    Need { part, assembly: own }
+  } else {
+    Need { part, assembly: otherwise }
+  }
+}
+
 // A companion goes in its own assembly, or if it's a general part, where its main part goes.
 pub fn Catalog.companion_need(self, main: Need, part: PartNumber) -> Need {
+  claim result == @placed(part, main.assembly)
+
   page = @pages.get(part) else return Need { part, assembly: main.assembly }
   Need { part, assembly: page.assembly else main.assembly }
 }
@@ -94,6 +113,8 @@ pub type Misfit =
 // Places a wanted part on the vehicle. It has to be a part that was first used on that chassis,
 // since a chain of replacements that begins with the wrong part ends with one.
 pub fn Catalog.wanted_need(self, vehicle: Vehicle, wanted: Wanted) -> Need {
+  claim if succeeds { result == @placed(wanted.part, wanted.assembly) }
+
   page = @pages.get(wanted.part) else fail Misfit.unlisted
   if wanted.assembly is some(given) {
     if not @assemblies.has(given) { fail Misfit.unknown_assembly(given) }
