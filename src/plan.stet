@@ -22,6 +22,8 @@ pub type Verdict = ready(List<Fit>) | blocked(List<Obstacle>) | undecided
 // Each list, like the ledger's baskets, has one entry for each repair.
 pub data Plan { verdicts: List<Verdict>, routes: List<Routes>, ledger: Ledger }
 
+pub fn Plan.ready_count(self) -> Int { @verdicts.count(verdict => verdict is :ready(_)) }
+
 type Planner { catalog: read Catalog, stock: read Stock, demands: List<List<Demand>>, plan: Plan }
 
 // A repair is left undecided if it takes more than `max_steps`.
