@@ -18,7 +18,7 @@ import ./service { Unavailable }
 // Finds a complete set of parts in stock for each repair. Set CATALOG_URL and DISTRIBUTOR_URL.
 data Options {
   job: cli.FileOrDash,          // a JSON file of repairs, the most urgent first
-  max_steps: Size = 5_000_000,  // how long to search for one repair before leaving it undecided
+  max_steps: Size = 1_000_000,  // how long to search for one repair before leaving it undecided
 }
 
 Options is cli.Cli { job as "JOB" }

@@ -5,8 +5,12 @@ import ./effort { Effort }
 import ./parts { PartNumber }
 
 // A chain of replacements that ends at `part`. It has no steps if that's the needed part itself.
-// `companions` adds up what all the steps ask for, for one piece.
-pub data Route { part: PartNumber, steps: List<Step> = [], companions: Map<Need, Int> = Map() }
+// `companions` adds up what all the steps ask for, for one piece. Routes share their steps.
+pub data Route {
+  part: PartNumber,
+  steps: List<Frozen<Step>> = [],
+  companions: Map<Need, Int> = Map(),
+}
 
 // The routes for each need of a repair, including its companions' needs.
 pub type Routes = Map<Need, List<Route>>
@@ -17,7 +21,7 @@ fn Route.then(self, step: Step, catalog: Catalog, need: Need) -> Route {
     companions.get_or_insert(catalog.companion_need(need, pieces.part), 0) += pieces.quantity
   }
 
-  Route { part: step.to, steps: @steps + [step], companions }
+  Route { part: step.to, steps: @steps + [Frozen.of(step)], companions }
 }
 
 fn Route.needs_no_more_than(self, other: Route) -> Bool {

@@ -54,6 +54,8 @@ pub fn find_supplies(
   open: Basket,
   edit effort: Effort,
 ) -> Outcome {
+  if shortage_by_count(demands, routes, stock, open) is some(shortage) { return :short(shortage) }
+
   var translator = Translator { routes, stock }
   problem = translator.problem_for(demands, open)
   match solver.solve(problem, edit effort) {
@@ -63,6 +65,40 @@ pub fn find_supplies(
       skus: bins.filter_map(bin => translator.sku_on(bin)),
     })
   }
+}
+
+// A demand takes at least `units` from among `skus`, whichever routes it follows.
+data Draw { demand: Demand, skus: Set<Sku>, units: Int }
+
+fn least_draw(demand: Demand, routes: [Routes], stock: Stock) -> Draw {
+  parts = Set.of(routes_of(routes, demand.repair, demand.need).map(route => route.part)).keys()
+  skus = Set.of(parts.flat_map(part => stock.offers(part)))
+  largest = skus.map(sku => parts.sum(part => stock.item(sku).pieces_of(part))).max()
+  Draw {
+    demand,
+    skus,
+    units: if largest is some(pieces) { demand.count.ceil_div(pieces) } else { 0 },
+  }
+}
+
+// Sees at once that nine vehicles can't share eight pumps, where the solver would try each way of
+// handing them out.
+fn shortage_by_count(demands: [Demand], routes: [Routes], stock: Stock, open: Basket) -> Shortage? {
+  draws = demands.map(demand => least_draw(demand, routes, stock))
+  for pool in Set.of(draws.map(draw => draw.skus.keys().sorted())) {
+    // One kit may serve several demands of a repair, so only its largest is counted.
+    var largest = Map<Size, Draw>()
+    for draw in draws {
+      if draw.units <= (largest.get(draw.demand.repair)?.units else 0) { continue }
+      if draw.skus.all(sku => pool.has(sku)) { largest[draw.demand.repair] = draw }
+    }
+
+    if largest.values().sum(draw => draw.units) > pool.sum(sku => units_in(open, sku)) {
+      return Shortage { demands: largest.map((_, draw) => draw.demand), skus: pool }
+    }
+  }
+
+  none
 }
 
 fn Translator.problem_for(edit self, demands: [Demand], open: Basket) -> Problem {
@@ -122,7 +158,7 @@ fn Translator.supplies_from(self, choices: [Choice]) -> Map<Size, Supply> {
           need,
           count: choice.uses,
           part: route.part,
-          steps: route.steps,
+          steps: route.steps.map(step => step.value),
           depth: choice.depth,
         }
 

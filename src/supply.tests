@@ -69,3 +69,10 @@ test "a repair takes a replacement to leave the only piece that suits another" {
     [item_of("B", 1), item_of("C", 1)],
   ) == "1 [C] | 1 [B]"
 }
+
+test "too many vehicles for the stock are seen without a search" {
+  substitutes = ["B", "C", "D", "E", "F", "G"]
+  replacements = substitutes.map(part => one_way("A", part))
+  expect shop(List.filled(25, "A"), replacements, substitutes.map(part => item_of(part, 4)))
+    == "short of [B] [C] [D] [E] [F] [G]"
+}
