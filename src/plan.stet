@@ -9,6 +9,7 @@ import ./ledger { Basket, Ledger, units_in }
 import ./routes { Routes }
 import ./stock { Stock }
 import ./supply { Demand, Fit, Outcome, Shortage }
+import ./thrift
 
 pub type Obstacle =
   | unknown_swap(Assembly)
@@ -58,6 +59,9 @@ pub fn make_plan(repairs: [Repair], catalog: Catalog, stock: Stock, max_steps: S
       planner.plan.verdicts[at] = :undecided
     }
   }
+
+  // This comes last, so that no saving takes stock that another repair needs.
+  for at in 0..repairs.size { planner.economize(at) }
 
   plan = take planner.plan
   for at, verdict in plan.verdicts {
@@ -155,4 +159,10 @@ fn Planner.make_room(edit self, at: Size, edit effort: Effort) -> Obstacle? {
 
     group = (group + holders).sorted()
   }
+}
+
+fn Planner.economize(edit self, at: Size) {
+  :ready(fits) = @plan.verdicts[at] else return
+  open = @plan.ledger.open_to([at])
+  @plan.ledger.promise(at, thrift.cheaper_basket(fits, @plan.ledger.baskets[at], open, @stock))
 }

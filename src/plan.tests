@@ -78,3 +78,23 @@ test "a repair that takes too long is undecided, and the next is still tried" {
   items = ["A", "B", "C", "D"].map(part => item_of(part, 1))
   expect outcomes(wanting(["A B C D", "A"]), [], items, max_steps: 10) == ["undecided", "1 [A]"]
 }
+
+test "a loose part isn't bought if a kit on the list has it too" {
+  expect outcomes(wanting(["A B"]), [], [item_of("A", 1, 10), item_of("A B", 1, 50)]) == ["1 [A B]"]
+}
+
+test "a kit is bought if it costs less than its wanted parts" {
+  loose = [item_of("A", 2, 50), item_of("B", 2, 50)]
+  expect outcomes(wanting(["A*2 B*2"]), [], loose + [item_of("A B C", 2, 99)]) == ["2 [A B C]"]
+  expect outcomes(wanting(["A*2 B*2"]), [], loose + [item_of("A B C", 2, 101)]) == ["2 [A], 2 [B]"]
+}
+
+test "a large pack isn't bought for a few pieces" {
+  items = [item_of("A", 9, 10), item_of("A*100", 9, 500)]
+  expect outcomes(wanting(["A*3", "A*103"]), [], items) == ["3 [A]", "1 [A*100], 3 [A]"]
+}
+
+test "a saving never takes what a later repair needs" {
+  items = [item_of("A", 1, 50), item_of("B", 1, 50), item_of("A B C", 1, 60)]
+  expect outcomes(wanting(["A B", "C"]), [], items) == ["1 [A], 1 [B]", "1 [A B C]"]
+}

@@ -11,6 +11,7 @@ import ./plan { Obstacle, Plan }
 import ./routes { Route, Routes }
 import ./stock { Stock }
 import ./supply { Demand, Fit }
+import ./thrift
 
 type Writer { repairs: [Repair], catalog: read Catalog, stock: read Stock, text: Text = "" }
 
@@ -66,16 +67,14 @@ fn Writer.heading(edit self, status: Str, repair: Repair) {
 // ## A repair that's ready
 
 fn Writer.shopping_list(edit self, basket: Basket) {
-  var rows = List<List<Text>>(), total: i128 = 0
+  var rows = List<List<Text>>()
   for sku, units in basket {
     item = @stock.item(sku)
-    cost = units * item.price
-    total += cost
     label = printf.replace_control_chars("{units} × {sku} {item.name} ({listed(item.contents)})")
-    rows.push([label, "TZS", cost.with_commas()])
+    rows.push([label, "TZS", (units * item.price).with_commas()])
   }
 
-  rows.push(["Total", "TZS", "{total}".with_commas()])
+  rows.push(["Total", "TZS", "{thrift.cost_of(basket, @stock)}".with_commas()])
   @line(1, "Buy")
   for row in unicode.format_table(rows, [:left, :left, :right]).lines() { @line(2, row) }
 }
