@@ -44,7 +44,7 @@ def run(title, replacements, items, repairs):
 
     began = time.monotonic()
     done = subprocess.run(
-        [os.environ["PROGRAM"], "-"], input=json.dumps({"repairs": repairs}), capture_output=True, text=True,
+        [os.environ["PROGRAM"], "-"], input=json.dumps({"repairs": repairs}), capture_output=True, encoding="utf-8",
         env={**os.environ, "CATALOG_URL": url, "DISTRIBUTOR_URL": url}, timeout=300)
     statuses = collections.Counter(re.findall(r"^([A-Z ]+): ", done.stdout, re.M))
     print(f"{title}: {dict(statuses)} in {time.monotonic() - began:.1f} s")
