@@ -1,6 +1,5 @@
 // Compares the planner with a brute-force model of the spec, in small random workshops. The model
 // calls nothing of the program's.
-import arrays
 import random { Rng }
 import ./catalog { Replacement }
 import ./job { Repair }
@@ -43,13 +42,15 @@ fn any_world(seed: u64) -> World {
 // How many of each part, or of each item.
 type Counts = [Int; 5]
 
+fn counts_by(count: fn(Int) -> Int) -> Counts { [count(0), count(1), count(2), count(3), count(4)] }
+
 fn index_of(part: Str) -> Int { letters.find(part[0]) else panic("it's one of the letters") }
 
 fn just_one(at: Int) -> Counts {
-  arrays.filled_by(i => if i == at { 1 } else { 0 })
+  counts_by(i => if i == at { 1 } else { 0 })
 }
 
-fn plus(a: Counts, b: Counts) -> Counts { arrays.filled_by(i => a[i] + b[i]) }
+fn plus(a: Counts, b: Counts) -> Counts { counts_by(i => a[i] + b[i]) }
 fn is_within(a: Counts, b: Counts) -> Bool { [0, 1, 2, 3, 4].all(i => a[i] <= b[i]) }
 
 // Adds to a list that keeps only the least counts. Returns false if these weren't among them.
@@ -72,7 +73,7 @@ fn sums(left: [Counts], right: [Counts], limit: Counts) -> List<Counts> {
   least
 }
 
-fn World.on_shelves(self) -> Counts { arrays.filled_by(i => Int(@items.get(i)?.in_stock else 0)) }
+fn World.on_shelves(self) -> Counts { counts_by(i => Int(@items.get(i)?.in_stock else 0)) }
 
 fn World.pieces_in(self, basket: Counts) -> Counts {
   var counts: Counts = [0; 5]
@@ -123,7 +124,7 @@ fn World.baskets_for(self, repair: Repair) -> List<Counts> {
   sets = @sets_for(repair)
   var least = List<Counts>()
   for code in 0..1024 {
-    basket: Counts = arrays.filled_by(i => (code >> (2 * i)) & 3)
+    basket: Counts = counts_by(i => (code >> (2 * i)) & 3)
     if not is_within(basket, @on_shelves()) { continue }
     pieces = @pieces_in(basket)
     if sets.any(set => is_within(set, pieces)) { _ = add_least(edit least, basket) }
